@@ -1,0 +1,21 @@
+# Notes
+
+## Open questions about the spec
+- **What do the two servers send?** The spec names no API, so this program defines one. A real
+  dealer's or manufacturer's will need its own src/dealer.stet or src/maker.stet.
+- **Does a replacement reopen a finished repair?** Only if it says `redo`. Otherwise the earlier
+  repair stands, and closes the replacement too.
+- **What if a required fix doesn't cover the car?** It isn't done, since it may be for equipment
+  that the car lacks. The fix that requires it goes ahead, and the sheet says so.
+- **What if the repair history can't be fetched?** The spec only speaks of build details. The car is
+  unchecked here too, since assuming no repairs would have finished work done again.
+
+## Rules that must always hold
+1. A car is never shown as clear unless it was really checked. If its build details couldn't be
+   fetched, it's marked unchecked.
+2. A finished repair never closes a later campaign that says it must be redone.
+3. The first and the last car of a serial range are covered, and their neighbors outside it aren't.
+4. No open recall goes missing: the sheet has its fix, or the fix that replaces it.
+5. A fix is never scheduled before one that it requires.
+6. A dismantling step that several fixes share is counted once.
+7. Every booking of the day appears in the report.
