@@ -1,0 +1,25 @@
+// Short ways to write test data.
+import ./campaign { Batch, Build, Campaign }
+import ./code { Code }
+
+pub fn code_of(text: Str) -> Code { Code.read(text) else panic("a test's code isn't blank") }
+
+pub fn codes(words: Str) -> List<Code> { words.words().map(word => code_of(word)) }
+
+pub fn car(serial: Int = 150, factory: Str = "OHIO", options: Str = "") -> Build {
+  Build { vin: code_of("VIN1"), factory: code_of(factory), serial, options: codes(options) }
+}
+
+pub fn batch(first: Int, last: Int, factory: Str = "OHIO", options: Str = "") -> Batch {
+  Batch {
+    factory: code_of(factory),
+    first_serial: first,
+    last_serial: last,
+    options: codes(options),
+  }
+}
+
+// A campaign that covers `car()`.
+pub fn fix(id: Str) -> Campaign {
+  Campaign { id: code_of(id), title: "Fix {id}", coverage: [batch(100, 200)], repair_minutes: 30 }
+}
