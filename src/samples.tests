@@ -1,5 +1,5 @@
 // Short ways to write test data.
-import ./campaign { Batch, Build, Campaign }
+import ./campaign { Batch, Build, Campaign, Replacement }
 import ./code { Code }
 
 pub fn code_of(text: Str) -> Code { Code.read(text) else panic("a test's code isn't blank") }
@@ -22,4 +22,8 @@ pub fn batch(first: Int, last: Int, factory: Str = "OHIO", options: Str = "") ->
 // A campaign that covers `car()`.
 pub fn fix(id: Str) -> Campaign {
   Campaign { id: code_of(id), title: "Fix {id}", coverage: [batch(100, 200)], repair_minutes: 30 }
+}
+
+pub fn replacing(id: Str, earlier: Str, redo: Bool) -> Campaign {
+  Campaign { ..fix(id), replaces: Replacement { campaign: code_of(earlier), redo } }
 }
