@@ -97,3 +97,28 @@ fn trace_back(campaign: Campaign, listed: Map<Code, Campaign>) -> Recall {
 pub fn Recall.replaces(self, earlier: Code) -> Bool {
   @lineage.any(link => link.campaign == earlier)
 }
+
+// The lineage of a replaced campaign is the rest of its replacement's.
+pub proof fn lineages_nest(catalog: Catalog, later: Recall, earlier: Recall) {
+  require catalog.recalls.get(later.campaign.id) == later
+  require catalog.recalls.get(earlier.campaign.id) == earlier
+  require later.replaces(earlier.campaign.id)
+
+  claim earlier.lineage.size < later.lineage.size
+  claim every link in earlier.lineage { later.replaces(link.campaign) }
+
+  at = later.lineage.find_where(link => link.campaign == earlier.campaign.id) else return
+  links_match(catalog, later, earlier, at, earlier.lineage.size)
+}
+
+proof fn links_match(catalog: Catalog, later: Recall, earlier: Recall, at: Int, count: Int) {
+  require catalog.recalls.get(later.campaign.id) == later
+  require catalog.recalls.get(earlier.campaign.id) == earlier
+  require 0 <= at < later.lineage.size and later.lineage[at].campaign == earlier.campaign.id
+  require 0 <= count <= earlier.lineage.size
+
+  claim at + count < later.lineage.size
+  claim every i in 0..count { earlier.lineage[i] == later.lineage[at + 1 + i] }
+
+  if count > 0 { links_match(catalog, later, earlier, at, count - 1) }
+}

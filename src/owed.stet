@@ -1,0 +1,111 @@
+// Works out which fixes a car is still owed. `completed` has the campaign of each finished repair.
+import ./campaign { Build }
+import ./catalog { Catalog, Recall }
+import ./code { Code }
+
+// Whether the fix of campaign `fix` is that of `wanted`, or a later one that replaces it.
+pub fn stands_for(campaigns: Catalog, fix: Code, wanted: Code) -> Bool {
+  fix == wanted or (campaigns.recalls.get(fix) is some(recall) and recall.replaces(wanted))
+}
+
+// Whether a repair that was finished under the campaign `repair` leaves nothing to do for `recall`.
+fn closes(campaigns: Catalog, repair: Code, recall: Recall) -> Bool {
+  // An earlier repair stands exactly if no campaign since has said to redo it.
+  claim every i, link in recall.lineage {
+    if link.campaign == repair {
+      result == every j in 0..=i { not recall.lineage[j].redo }
+    }
+  }
+
+  claim if not recall.replaces(repair) {
+    result == stands_for(campaigns, repair, recall.campaign.id)
+  }
+
+  match recall.lineage.find_where(link => link.campaign == repair) {
+    some(at) => not recall.lineage[..at + 1].any(link => link.redo)
+    none => stands_for(campaigns, repair, recall.campaign.id)
+  }
+}
+
+fn is_open(campaigns: Catalog, recall: Recall, build: Build, completed: [Code]) -> Bool {
+  // A campaign that says to redo a repair stays open until its own fix, or a later one, is done.
+  claim if recall.campaign.replaces is some(link) and link.redo {
+    result
+      or not recall.campaign.covers(build)
+      or completed.any(repair => stands_for(campaigns, repair, recall.campaign.id))
+  }
+
+  recall.campaign.covers(build) and not completed.any(repair => closes(campaigns, repair, recall))
+}
+
+// Returns the open recalls in the manufacturer's order, less those that another open one replaces.
+pub fn owed_recalls(campaigns: Catalog, build: Build, completed: [Code]) -> List<Recall> {
+  // Nothing is owed that doesn't cover the car, or that it has already had.
+  claim every recall in result {
+    recall.campaign.covers(build) and not completed.has(recall.campaign.id)
+  }
+
+  // The car doesn't get both a fix and its replacement.
+  claim every earlier in result {
+    every later in result { not later.replaces(earlier.campaign.id) }
+  }
+
+  // No open recall goes missing.
+  claim every id, recall in campaigns.recalls {
+    if is_open(campaigns, recall, build, completed) {
+      any owed in result { owed.campaign.id == id or owed.replaces(id) }
+    }
+  }
+
+  open = campaigns.recalls.filter_map((_, recall) => {
+    if is_open(campaigns, recall, build, completed) { recall } else { none }
+  })
+
+  prove every recall in open { campaigns.recalls.get(recall.campaign.id) == recall }
+  prove every _, recall in campaigns.recalls {
+    if is_open(campaigns, recall, build, completed) { open.has(recall) }
+  }
+
+  latest_of(campaigns, open)
+}
+
+fn latest_of(campaigns: Catalog, open: [Recall]) -> List<Recall> {
+  proved require every recall in open { campaigns.recalls.get(recall.campaign.id) == recall }
+
+  claim every recall in result {
+    open.has(recall) and every later in open { not later.replaces(recall.campaign.id) }
+  }
+
+  claim every recall in open {
+    any kept in result {
+      kept.campaign.id == recall.campaign.id or kept.replaces(recall.campaign.id)
+    }
+  }
+
+  prove every recall in open { has_latest(open, recall.campaign.id) } by {
+    one_is_latest(campaigns, open, recall.campaign.id)
+  }
+
+  open.filter(recall => not open.any(later => later.replaces(recall.campaign.id)))
+}
+
+spec fn has_latest(open: [Recall], id: Code) -> Bool {
+  any kept in open {
+    (kept.campaign.id == id or kept.replaces(id))
+      and every later in open { not later.replaces(kept.campaign.id) }
+  }
+}
+
+// Of the recalls that stand for `id`, nothing can replace the one with the longest lineage.
+proof fn one_is_latest(campaigns: Catalog, open: [Recall], id: Code) {
+  require every recall in open { campaigns.recalls.get(recall.campaign.id) == recall }
+  require any recall in open { recall.campaign.id == id }
+
+  claim has_latest(open, id)
+
+  heirs = open.filter(recall => recall.campaign.id == id or recall.replaces(id))
+  kept = heirs.max_by(recall => recall.lineage.size) else return
+  prove every later in open { not later.replaces(kept.campaign.id) } by {
+    if later.replaces(kept.campaign.id) { catalog.lineages_nest(campaigns, later, kept) }
+  }
+}
