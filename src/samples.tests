@@ -1,6 +1,7 @@
 // Short ways to write test data.
 import ./campaign { Batch, Build, Campaign, Replacement }
 import ./code { Code }
+import ./order { Job }
 
 pub fn code_of(text: Str) -> Code { Code.read(text) else panic("a test's code isn't blank") }
 
@@ -27,3 +28,5 @@ pub fn fix(id: Str) -> Campaign {
 pub fn replacing(id: Str, earlier: Str, redo: Bool) -> Campaign {
   Campaign { ..fix(id), replaces: Replacement { campaign: code_of(earlier), redo } }
 }
+
+pub fn ids(jobs: [Job]) -> Text { jobs.map(job => "{job.campaign.id}").join(" ") }
