@@ -19,3 +19,9 @@
 5. A fix is never scheduled before one that it requires.
 6. A dismantling step that several fixes share is counted once.
 7. Every booking of the day appears in the report.
+
+## Other rules
+- A repair that was done under a replacement closes the campaigns that it replaces.
+- A replacement has its own `requires`, and doesn't inherit those of the fix that it replaces.
+- A job whose required fix has been replaced waits for the replacement, if the car is owed that.
+- A campaign that requires the fix that it replaces is on hold, unless that repair has been done.

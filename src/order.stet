@@ -6,7 +6,7 @@ import ./code { Code }
 pub data Job {
   campaign: Campaign,
   after: List<Code> = [],   // the fixes that have to be done first
-  waived: List<Code> = [],  // required fixes that don't cover this car
+  waived: List<Code> = [],  // required fixes that this car isn't owed, and never had
   redoes: List<Code> = [],  // finished repairs that this has to redo
 }
 

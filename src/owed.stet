@@ -27,7 +27,7 @@ fn closes(campaigns: Catalog, repair: Code, recall: Recall) -> Bool {
   }
 }
 
-fn is_open(campaigns: Catalog, recall: Recall, build: Build, completed: [Code]) -> Bool {
+pub fn is_open(campaigns: Catalog, recall: Recall, build: Build, completed: [Code]) -> Bool {
   // A campaign that says to redo a repair stays open until its own fix, or a later one, is done.
   claim if recall.campaign.replaces is some(link) and link.redo {
     result

@@ -1,14 +1,10 @@
 import ./campaign { Campaign, Replacement }
-import ./samples { batch, car, code_of, codes, fix, replacing }
+import ./samples { car, code_of, codes, fix, for_other_cars, replacing }
 
 fn owed(campaigns: [Campaign], completed: Str) -> Text {
   owed_recalls(Catalog(campaigns), car(), codes(completed))
     .map(recall => "{recall.campaign.id}")
     .join(" ")
-}
-
-fn for_other_cars(campaign: Campaign) -> Campaign {
-  Campaign { ..campaign, coverage: [batch(1, 2)] }
 }
 
 test "a campaign is owed until its repair is done" {

@@ -30,3 +30,11 @@ pub fn replacing(id: Str, earlier: Str, redo: Bool) -> Campaign {
 }
 
 pub fn ids(jobs: [Job]) -> Text { jobs.map(job => "{job.campaign.id}").join(" ") }
+
+pub fn requiring(id: Str, required: Str) -> Campaign {
+  Campaign { ..fix(id), requires: codes(required) }
+}
+
+pub fn for_other_cars(campaign: Campaign) -> Campaign {
+  Campaign { ..campaign, coverage: [batch(1, 2)] }
+}

@@ -1,0 +1,56 @@
+import ./campaign { Campaign }
+import ./samples { car, codes, fix, for_other_cars, ids, replacing, requiring }
+
+fn schedule(campaigns: [Campaign], completed: Str = "") -> Schedule {
+  schedule_for(Catalog(campaigns), car(), codes(completed))
+}
+
+fn planned(campaigns: [Campaign], completed: Str = "") -> (Text, Text) {
+  jobs = schedule(campaigns, completed)
+  (ids(jobs.ordered), ids(jobs.held))
+}
+
+test "a required fix comes first, unless it's done" {
+  expect planned([requiring("B", "A"), fix("A")]) == ("A B", "")
+  expect planned([requiring("B", "A"), fix("A")], "A") == ("B", "")
+}
+
+test "a required fix's replacement comes first in its place" {
+  campaigns = [requiring("B", "A"), fix("A"), replacing("A2", "A", true)]
+  expect planned(campaigns, each("", "A")) == ("A2 B", "")
+  expect planned(campaigns, "A2") == ("B", "")
+}
+
+test "a required fix that doesn't cover the car is waived" {
+  campaigns = [requiring("B", "A"), for_other_cars(fix("A"))]
+  expect planned(campaigns) == ("B", "")
+  expect schedule(campaigns).ordered[0].waived == codes("A")
+  expect schedule(campaigns, "A").ordered[0].waived.is_empty()
+}
+
+test "a required campaign that isn't listed holds the job, unless the car has had it" {
+  expect planned([requiring("B", "GONE"), fix("C")]) == ("C", "B")
+  expect planned([requiring("B", "GONE")], "GONE") == ("B", "")
+
+  campaigns = [requiring("B", "GONE"), replacing("NEW", "GONE", false)]
+  expect planned(campaigns) == ("NEW B", "")
+  expect planned(campaigns, "NEW") == ("B", "")
+}
+
+test "fixes that require each other are held, unless one is done" {
+  campaigns = [requiring("A", "B"), requiring("B", "A")]
+  expect planned(campaigns) == ("", "A B")
+  expect planned(campaigns, "A") == ("B", "")
+}
+
+test "a redo can require the repair that it replaces" {
+  campaigns = [fix("A"), Campaign { ..replacing("B", "A", true), requires: codes("A") }]
+  expect planned(campaigns, "A") == ("B", "")
+  expect planned(campaigns) == ("", "B")
+}
+
+test "a job names the finished repairs that it redoes" {
+  campaigns = [fix("A"), replacing("B", "A", true), replacing("C", "B", false)]
+  expect schedule(campaigns, "A").ordered[0].redoes == codes("A")
+  expect schedule(campaigns).ordered[0].redoes.is_empty()
+}
