@@ -25,3 +25,5 @@
 - A replacement has its own `requires`, and doesn't inherit those of the fix that it replaces.
 - A job whose required fix has been replaced waits for the replacement, if the car is owed that.
 - A campaign that requires the fix that it replaces is on hold, unless that repair has been done.
+- If campaigns allow different times for the same dismantling step, the longest counts.
+- Parts are never shared: two fixes that each need a clip get two.
