@@ -1,0 +1,30 @@
+// What the two servers have in common: how they're called, and how they send a list in pages.
+import error
+import json { Json }
+import web
+
+// Every call only reads, so one that fails can simply be made again.
+pub fn with_retries(api: web.Client) -> web.Client {
+  web.Client { ..api, retry: web.Retry { max_attempts: 3, statuses: [429, 500, 502, 503, 504] } }
+}
+
+// `next` is null on the last page. It can't be left out, or a reply of some other shape could pass
+// for the end of the list.
+pub data Page<T> { items: List<T>, next: Text?? }
+pub Page<T: Json> is Json
+
+// Returns the whole list or fails, since part of a list could make a car look clear. `fetch` gets
+// each page's cursor, which is none for the first.
+pub fn all_pages<T: Owned>(fetch: fn(Str?) -> Page<T> fails error.Error) -> List<T> {
+  var items = List<T>(), seen = Set<Text>(), page = fetch(none)
+  loop {
+    Page { items: more, next } = take page
+    items.append(more)
+    ending = next else fail error.other("a page doesn't say whether another follows it")
+    cursor = ending else return items
+    if seen.has(cursor) { fail error.other("the list's pages go round in a circle") }
+
+    seen.add(cursor)
+    page = fetch(cursor)
+  }
+}
