@@ -45,6 +45,11 @@ pub fn owed_recalls(campaigns: Catalog, build: Build, completed: [Code]) -> List
     recall.campaign.covers(build) and not completed.has(recall.campaign.id)
   }
 
+  claim every recall in result {
+    campaigns.recalls.get(recall.campaign.id) == recall
+      and is_open(campaigns, recall, build, completed)
+  }
+
   // The car doesn't get both a fix and its replacement.
   claim every earlier in result {
     every later in result { not later.replaces(earlier.campaign.id) }

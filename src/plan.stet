@@ -18,6 +18,13 @@ pub fn schedule_for(campaigns: Catalog, build: Build, completed: [Code]) -> Sche
     job.campaign.covers(build) and not completed.has(job.campaign.id)
   }
 
+  // Every job is for a recall that's open.
+  claim every job in result.ordered + result.held {
+    campaigns.recalls.get(job.campaign.id) is some(recall)
+      and recall.campaign == job.campaign
+      and is_open(campaigns, recall, build, completed)
+  }
+
   // No job starts while a fix that it requires is still open.
   claim every at, job in result.ordered {
     every id in job.campaign.requires {

@@ -1,0 +1,70 @@
+// Checks one car against both servers.
+import ./campaign { Build, Campaign }
+import ./catalog { Catalog }
+import ./code { Code }
+import ./dealer { Dealer }
+import ./maker { Maker }
+import ./owed { is_open }
+import ./plan
+import ./sheet { Sheet }
+
+pub type Verdict = clear | owed(Sheet) | unchecked(Gap)
+
+// What kept a car from being checked.
+pub type Gap =
+  | no_vin
+  | no_campaigns(reason: Text)
+  | no_build(reason: Text)
+  | no_history(reason: Text, covering: List<Campaign>)
+
+pub fn check_car(
+  dealership: Dealer,
+  manufacturer: Maker,
+  campaigns: Catalog,
+  vin: Code,
+) -> Verdict {
+  // A car is unchecked unless its own build details and history both arrived.
+  claim result is :unchecked(_)
+    or (Maker.build(_, vin) returned _ and Dealer.completed_campaigns(_, vin) returned _)
+
+  // If they did, it's clear exactly when they leave no recall open.
+  claim every Maker.build(_, _) returned build {
+    every Dealer.completed_campaigns(_, _) returned completed {
+      if has_open_recall(campaigns, build, completed) {
+        result is :owed(_)
+      } else {
+        result is :clear
+      }
+    }
+  }
+
+  build = manufacturer.build(vin) catch e { return :unchecked(:no_build(e.operator_message())) }
+  completed = dealership.completed_campaigns(vin) catch e {
+    covering = campaigns.recalls.filter_map((_, recall) => {
+      if recall.campaign.covers(build) { recall.campaign } else { none }
+    })
+
+    return :unchecked(:no_history(e.operator_message(), covering))
+  }
+
+  judge(campaigns, build, completed)
+}
+
+spec fn has_open_recall(campaigns: Catalog, build: Build, completed: [Code]) -> Bool {
+  any _, recall in campaigns.recalls { is_open(campaigns, recall, build, completed) }
+}
+
+fn judge(campaigns: Catalog, build: Build, completed: [Code]) -> Verdict {
+  claim if has_open_recall(campaigns, build, completed) {
+    result is :owed(_)
+  } else {
+    result is :clear
+  }
+
+  schedule = plan.schedule_for(campaigns, build, completed)
+  if schedule.ordered.is_empty() and schedule.held.is_empty() {
+    :clear
+  } else {
+    :owed(Sheet(schedule))
+  }
+}
