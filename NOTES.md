@@ -27,3 +27,5 @@
 - A campaign that requires the fix that it replaces is on hold, unless that repair has been done.
 - If campaigns allow different times for the same dismantling step, the longest counts.
 - Parts are never shared: two fixes that each need a clip get two.
+- Cars are listed by their first booking's time. A car that's booked twice in a day gets one sheet.
+- A campaign or a booking that's repeated exactly, as when a list shifts between pages, counts once.

@@ -1,6 +1,8 @@
 // Short ways to write test data.
+import time
 import ./campaign { Batch, Build, Campaign, Replacement }
 import ./code { Code }
+import ./dealer { Booking }
 import ./order { Job }
 
 pub fn code_of(text: Str) -> Code { Code.read(text) else panic("a test's code isn't blank") }
@@ -37,4 +39,8 @@ pub fn requiring(id: Str, required: Str) -> Campaign {
 
 pub fn for_other_cars(campaign: Campaign) -> Campaign {
   Campaign { ..campaign, coverage: [batch(1, 2)] }
+}
+
+pub fn booking(id: Str, at: Str, vin: Text?, customer: Str = "Ann Lee") -> Booking {
+  Booking { id, time: time.TimeOfDay.parse(at) else panic("that's a time"), customer, vin }
 }
