@@ -1,0 +1,92 @@
+import ./campaign { Part, Step }
+import ./catalog { Catalog }
+import ./day { Visit }
+import ./plan
+import ./samples { booking, car, code_of, codes, fix, for_other_cars, replacing, requiring }
+
+fn printed(found: Verdict, customer: Str = "Ann Lee") -> Text {
+  visit = Visit { vin: code_of("VIN1"), bookings: [booking("7", "08:05", "VIN1", customer)] }
+  date = time.Date.read("2027-03-02") else panic("that's a date")
+  render(date, [CheckedVisit { visit, verdict: found }])
+}
+
+fn owing(campaigns: [Campaign], completed: Str = "") -> Verdict {
+  :owed(Sheet(plan.schedule_for(Catalog(campaigns), car(), codes(completed))))
+}
+
+test duration {
+  0   => "0 min"
+  59  => "59 min"
+  60  => "1 h 00 min"
+  125 => "2 h 05 min"
+}
+
+test "a work sheet has the steps, the fixes, the parts and the labor" {
+  dash = Step { code: code_of("D"), name: "Dashboard", minutes: 70 }
+  seat = Step { code: code_of("S"), name: "Seat", minutes: 5 }
+  clips = Part { number: code_of("P-1"), name: "Clip", quantity: 6 }
+  bag = Part { number: code_of("P-200"), name: "Airbag", quantity: 1 }
+  campaigns = [
+    Campaign { ..requiring("C", "B X"), dismantling: [dash, seat], parts: [clips] },
+    Campaign { ..replacing("B", "A", true), dismantling: [dash], parts: [clips, bag] },
+    replacing("E", "D", true),
+    for_other_cars(fix("X")),
+  ]
+  expect printed(owing(campaigns, "A")) == """
+    Open recalls for 2027-03-02
+
+    OWED VIN1
+      08:05 Ann Lee (booking 7)
+      Dismantling, with refitting
+        Dashboard  1 h 10 min  for B, C
+        Seat            5 min  for C
+      Fixes, in order
+        1. B Fix B (30 min)
+          REDO: the earlier repair under A has to be done again.
+        2. C Fix C (30 min)
+          Only after B.
+          Normally follows X, which this car isn't owed.
+        3. E Fix E (30 min)
+          Replaces D.
+      Parts
+        12 x  P-1    Clip
+         1 x  P-200  Airbag
+      Labor: 2 h 45 min
+
+    1 car: 1 owed, 0 clear, 0 unchecked
+
+    """
+}
+
+test "a held job says what it waits for" {
+  expect printed(owing([requiring("A", "GONE"), requiring("B", "A")])) == """
+    Open recalls for 2027-03-02
+
+    OWED VIN1
+      08:05 Ann Lee (booking 7)
+      ON HOLD, and not counted: ask the manufacturer
+        A Fix A
+          Needs GONE first, which the manufacturer doesn't list.
+        B Fix B
+          Needs A first, which is on hold.
+
+    1 car: 1 owed, 0 clear, 0 unchecked
+
+    """
+}
+
+test "an unchecked car is never shown as clear" {
+  gap: Gap = each(:no_vin, :no_campaigns("x"), :no_build("x"), :no_history("x", []))
+  text = printed(:unchecked(gap))
+  expect text.contains("\nUNCHECKED VIN1\n") and not text.contains("CLEAR")
+  expect text.ends_with("0 owed, 0 clear, 1 unchecked\n")
+}
+
+test "a server's text can't forge a line or reach the terminal" {
+  forged = "x\nCLEAR VIN2\u{1b}[2J"
+  text = printed(
+    each(:unchecked(:no_build(forged)), owing([Campaign { ..fix("A"), title: forged }])),
+    forged,
+  )
+  expect not text.contains("\nCLEAR") and not text.contains("\u{1b}")
+}
