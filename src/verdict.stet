@@ -17,6 +17,15 @@ pub type Gap =
   | no_build(reason: Text)
   | no_history(reason: Text, covering: List<Campaign>)
 
+// Whether someone has to find out more before all of this car's work is known and planned.
+pub fn Verdict.needs_attention(self) -> Bool {
+  match self {
+    :clear => false
+    :owed(work) => not work.schedule.held.is_empty()
+    :unchecked(_) => true
+  }
+}
+
 pub fn check_car(
   dealership: Dealer,
   manufacturer: Maker,
