@@ -1,8 +1,8 @@
 # Notes
 
 ## Open questions about the spec
-- **What do the two servers send?** The spec names no API, so this program defines one. A real
-  dealer's or manufacturer's will need its own src/dealer.stet or src/maker.stet.
+- **What do the two servers send?** The spec names no API, so README.md defines one. A real
+  dealer's or manufacturer's may need changes to src/dealer.stet or src/maker.stet.
 - **Does a replacement reopen a finished repair?** Only if it says `redo`. Otherwise the earlier
   repair stands, and closes the replacement too.
 - **What if a required fix doesn't cover the car?** It isn't done, since it may be for equipment
@@ -29,3 +29,9 @@
 - Parts are never shared: two fixes that each need a clip get two.
 - Cars are listed by their first booking's time. A car that's booked twice in a day gets one sheet.
 - A campaign or a booking that's repeated exactly, as when a list shifts between pages, counts once.
+- Fixes keep the manufacturer's order, except where one has to wait for another.
+- One bad campaign leaves every car unchecked, since it might have covered any of them. That's one
+  that's malformed, has no batch or a backward range, is listed twice with different details, or
+  replaces itself, even through others.
+- A malformed booking stops the report, unless all that's wrong is a missing or blank VIN.
+- A car that's unchecked for want of its history is shown with the campaigns that cover it.
