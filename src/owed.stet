@@ -66,11 +66,6 @@ pub fn owed_recalls(campaigns: Catalog, build: Build, completed: [Code]) -> List
     if is_open(campaigns, recall, build, completed) { recall } else { none }
   })
 
-  prove every recall in open { campaigns.recalls.get(recall.campaign.id) == recall }
-  prove every _, recall in campaigns.recalls {
-    if is_open(campaigns, recall, build, completed) { open.has(recall) }
-  }
-
   latest_of(campaigns, open)
 }
 

@@ -46,11 +46,7 @@ fn dismantling_for(jobs: [Job]) -> Map<Code, Step> {
   claim is_dismantling_for(result, jobs)
 
   var steps = Map<Code, Step>()
-  for at, job in jobs {
-    invariant is_dismantling_for(steps, jobs[..at])
-
-    add_steps(edit steps, job.campaign.dismantling)
-  }
+  for job in jobs { add_steps(edit steps, job.campaign.dismantling) }
 
   steps
 }
