@@ -33,25 +33,49 @@ fn all_unchecked(visits: [Visit], reason: Str) -> List<CheckedVisit> {
   visits.map(visit => CheckedVisit { visit, verdict: :unchecked(:no_campaigns(reason)) })
 }
 
+// Each booking is there once, under its own car, and nothing else is.
+pub spec fn is_grouping(visits: [Visit], bookings: [Booking]) -> Bool {
+  (every booking in bookings {
+    any visit in visits { visit.bookings.has(booking) }
+  })
+    and (every visit in visits {
+      is_one_car(visit) and every booking in visit.bookings { bookings.has(booking) }
+    })
+    and every i, visit in visits {
+      every j in 0..i { are_different_cars(visits[j], visit) }
+    }
+}
+
+// Nothing says that two bookings without a VIN are for the same car, so each is by itself.
+spec fn is_one_car(visit: Visit) -> Bool {
+  visit.bookings.size >= 1
+    and (visit.vin is not none or visit.bookings.size == 1)
+    and visit.bookings.all_distinct(booking => booking)
+    and every booking in visit.bookings { booking.car() == visit.vin }
+}
+
+spec fn are_different_cars(a: Visit, b: Visit) -> Bool {
+  (a.vin is none or a.vin != b.vin) and every booking in a.bookings { not b.bookings.has(booking) }
+}
+
 // Returns the cars in their order of arrival.
 fn visits_of(bookings: [Booking]) -> List<Visit> {
-  // Every booking is kept, under its own car.
-  claim every booking in bookings {
-    any visit in result { visit.vin == booking.car() and visit.bookings.has(booking) }
-  }
+  claim is_grouping(result, bookings)
 
   var visits = List<Visit>()
   by_time = bookings.sorted_by(booking => booking.time)
   for at, booking in by_time {
-    invariant every done in by_time[..at] {
-      any visit in visits { visit.vin == done.car() and visit.bookings.has(done) }
-    }
+    invariant is_grouping(visits, by_time[..at])
 
+    // Without a VIN, only an exact repeat is known to be the same car.
     vin = booking.car()
-    if vin is not none and visits.find_where(visit => visit.vin == vin) is some(same_car) {
-      _ = visits[same_car].bookings.push_unique(booking)
-    } else {
-      visits.push(Visit { vin, bookings: [booking] })
+    same_car = visits.find_where(visit => {
+      visit.vin == vin and (vin is not none or visit.bookings.has(booking))
+    })
+
+    match same_car {
+      some(found) => visits[found].bookings.push_unique(booking)
+      none => visits.push(Visit { vin, bookings: [booking] })
     }
   }
 

@@ -21,3 +21,15 @@ test "a car's bookings are put together, and an exact repeat is dropped" {
 test "bookings without a VIN aren't taken for one car" {
   expect grouped([booking("1", "08:00", none), booking("2", "09:00", "")]) == ["1", "2"]
 }
+
+test "an exact repeat of a booking without a VIN is dropped too" {
+  repeated = booking("1", "08:00", each(none, "", " "))
+  expect grouped([repeated, booking("2", "08:00", none), repeated]) == ["1", "2"]
+}
+
+test "bookings that share an id but differ are both kept" {
+  first = booking("1", "08:00", none)
+  expect grouped([first, booking("1", "09:00", none)]) == ["1", "1"]
+  expect grouped([first, booking("1", "08:00", none, "Bo")]) == ["1", "1"]
+  expect grouped([booking("1", "08:00", "A"), booking("1", "09:00", "A")]) == ["1+1"]
+}

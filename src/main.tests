@@ -188,6 +188,16 @@ test "a booking with an unusable VIN is unchecked" {
   })
 }
 
+test "a booking that's sent twice is printed and counted once, with or without a VIN" {
+  with_servers(() => {
+    repeated = bookings[0].replace(`"V100"`, each(`"V100"`, "null", `""`))
+    body = "\{\"items\":[{repeated},{repeated}],\"next\":null}"
+    set_peer_behavior("dealer", Behavior { path: "/bookings", body })
+    run = run_command("")
+    expect run.stdout.count("(booking 1)") == 1 and run.stdout.contains("\n1 car: ")
+  })
+}
+
 test "without the bookings there's no report" {
   with_servers(() => {
     set_peer("dealer", each(:down, :status(404), :stall))
