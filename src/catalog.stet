@@ -41,9 +41,13 @@ pub fn Catalog.new(campaigns: [Campaign]) -> Catalog {
     }
   }
 
+  claim if succeeds {
+    every _, recall in result.recalls { campaigns.has(recall.campaign) }
+  }
+
   var listed = Map<Code, Campaign>()
   for at, campaign in campaigns {
-    invariant every id, each in listed { each.id == id }
+    invariant every id, each in listed { each.id == id and campaigns.has(each) }
     invariant every done in campaigns[..at] { listed.get(done.id) == done }
 
     if listed.get(campaign.id) is some(other) and other != campaign {
@@ -63,6 +67,7 @@ pub fn Catalog.new(campaigns: [Campaign]) -> Catalog {
     recalls[id] = trace_back(campaign, listed)
   }
 
+  prove every id: Code { recalls.get(id)?.campaign.replaces == listed.get(id)?.replaces }
   Catalog { recalls }
 }
 

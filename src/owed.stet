@@ -3,8 +3,36 @@ import ./campaign { Build }
 import ./catalog { Catalog, Recall }
 import ./code { Code }
 
+// ## What it means to be owed a recall
+// These share no code with what they judge, so that a slip there can't change them too. `covers`
+// has an exact claim of its own.
+
+// Whether a repair under `repair` is the fix `wanted`, or a later one that replaces it.
+pub spec fn is_same_or_later(campaigns: Catalog, repair: Code, wanted: Code) -> Bool {
+  repair == wanted
+    or (campaigns.recalls.get(repair) is some(later)
+      and any link in later.lineage { link.campaign == wanted })
+}
+
+// Whether `repair` is an earlier fix that no campaign since, up to `recall`, has said to redo.
+pub spec fn still_stands(repair: Code, recall: Recall) -> Bool {
+  any i, link in recall.lineage {
+    link.campaign == repair and every j in 0..=i { not recall.lineage[j].redo }
+  }
+}
+
+pub spec fn is_due(campaigns: Catalog, recall: Recall, build: Build, completed: [Code]) -> Bool {
+  recall.campaign.covers(build) and every repair in completed {
+    not is_same_or_later(campaigns, repair, recall.campaign.id) and not still_stands(repair, recall)
+  }
+}
+
+// ## Working it out
+
 // Whether the fix of campaign `fix` is that of `wanted`, or a later one that replaces it.
 pub fn stands_for(campaigns: Catalog, fix: Code, wanted: Code) -> Bool {
+  claim result == is_same_or_later(campaigns, fix, wanted)
+
   fix == wanted or (campaigns.recalls.get(fix) is some(recall) and recall.replaces(wanted))
 }
 
@@ -27,7 +55,13 @@ fn closes(campaigns: Catalog, repair: Code, recall: Recall) -> Bool {
   }
 }
 
-pub fn is_open(campaigns: Catalog, recall: Recall, build: Build, completed: [Code]) -> Bool {
+fn is_open(campaigns: Catalog, recall: Recall, build: Build, completed: [Code]) -> Bool {
+  claim if campaigns.recalls.get(recall.campaign.id) == recall {
+    result == is_due(campaigns, recall, build, completed)
+  } by {
+    none_is_earlier_and_later(campaigns, recall)
+  }
+
   // A campaign that says to redo a repair stays open until its own fix, or a later one, is done.
   claim if recall.campaign.replaces is some(link) and link.redo {
     result
@@ -36,6 +70,18 @@ pub fn is_open(campaigns: Catalog, recall: Recall, build: Build, completed: [Cod
   }
 
   recall.campaign.covers(build) and not completed.any(repair => closes(campaigns, repair, recall))
+}
+
+proof fn none_is_earlier_and_later(campaigns: Catalog, recall: Recall) {
+  require campaigns.recalls.get(recall.campaign.id) == recall
+
+  claim every link in recall.lineage {
+    not is_same_or_later(campaigns, link.campaign, recall.campaign.id)
+  } by {
+    if campaigns.recalls.get(link.campaign) is some(earlier) {
+      catalog.lineages_nest(campaigns, recall, earlier)
+    }
+  }
 }
 
 // Returns the open recalls in the manufacturer's order, less those that another open one replaces.
@@ -47,7 +93,7 @@ pub fn owed_recalls(campaigns: Catalog, build: Build, completed: [Code]) -> List
 
   claim every recall in result {
     campaigns.recalls.get(recall.campaign.id) == recall
-      and is_open(campaigns, recall, build, completed)
+      and is_due(campaigns, recall, build, completed)
   }
 
   // The car doesn't get both a fix and its replacement.
@@ -57,7 +103,7 @@ pub fn owed_recalls(campaigns: Catalog, build: Build, completed: [Code]) -> List
 
   // No open recall goes missing.
   claim every id, recall in campaigns.recalls {
-    if is_open(campaigns, recall, build, completed) {
+    if is_due(campaigns, recall, build, completed) {
       any owed in result { owed.campaign.id == id or owed.replaces(id) }
     }
   }

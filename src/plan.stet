@@ -3,12 +3,12 @@ import ./campaign { Build }
 import ./catalog { Catalog, Recall }
 import ./code { Code }
 import ./order { Job, Schedule }
-import ./owed { is_open, stands_for }
+import ./owed { is_due, stands_for }
 
 pub fn schedule_for(campaigns: Catalog, build: Build, completed: [Code]) -> Schedule {
   // Every open recall is on the schedule or on hold, itself or by its replacement.
   claim every id, recall in campaigns.recalls {
-    if is_open(campaigns, recall, build, completed) {
+    if is_due(campaigns, recall, build, completed) {
       any job in result.ordered + result.held { stands_for(campaigns, job.campaign.id, id) }
     }
   }
@@ -22,14 +22,13 @@ pub fn schedule_for(campaigns: Catalog, build: Build, completed: [Code]) -> Sche
   claim every job in result.ordered + result.held {
     campaigns.recalls.get(job.campaign.id) is some(recall)
       and recall.campaign == job.campaign
-      and is_open(campaigns, recall, build, completed)
+      and is_due(campaigns, recall, build, completed)
   }
 
   // No job starts while a fix that it requires is still open.
   claim every at, job in result.ordered {
     every id in job.campaign.requires {
-      if campaigns.recalls.get(id) is some(recall)
-          and is_open(campaigns, recall, build, completed) {
+      if campaigns.recalls.get(id) is some(recall) and is_due(campaigns, recall, build, completed) {
         any earlier in result.ordered[..at] { stands_for(campaigns, earlier.campaign.id, id) }
       }
     }
@@ -38,7 +37,7 @@ pub fn schedule_for(campaigns: Catalog, build: Build, completed: [Code]) -> Sche
   recalls = owed.owed_recalls(campaigns, build, completed)
   owed_ids = recalls.map(recall => recall.campaign.id)
   prove every id, recall in campaigns.recalls {
-    if is_open(campaigns, recall, build, completed) {
+    if is_due(campaigns, recall, build, completed) {
       not completed.has(id) and any fix in owed_ids { stands_for(campaigns, fix, id) }
     }
   }
@@ -58,7 +57,7 @@ spec fn waits_for_open_fixes(
   completed: [Code],
 ) -> Bool {
   every id in job.campaign.requires {
-    if campaigns.recalls.get(id) is some(recall) and is_open(campaigns, recall, build, completed) {
+    if campaigns.recalls.get(id) is some(recall) and is_due(campaigns, recall, build, completed) {
       any fix in job.after { stands_for(campaigns, fix, id) }
     }
   }

@@ -4,7 +4,7 @@ import ./catalog { Catalog }
 import ./code { Code }
 import ./dealer { Dealer }
 import ./maker { Maker }
-import ./owed { is_open }
+import ./owed { is_due, is_same_or_later }
 import ./plan
 import ./sheet { Sheet }
 
@@ -60,7 +60,14 @@ pub fn check_car(
 }
 
 spec fn has_open_recall(campaigns: Catalog, build: Build, completed: [Code]) -> Bool {
-  any _, recall in campaigns.recalls { is_open(campaigns, recall, build, completed) }
+  any _, recall in campaigns.recalls { is_due(campaigns, recall, build, completed) }
+}
+
+// The car has a work sheet, with this fix or its replacement scheduled or on hold.
+spec fn is_owed(verdict: Verdict, campaigns: Catalog, id: Code) -> Bool {
+  verdict is :owed(work) and any job in work.schedule.ordered + work.schedule.held {
+    is_same_or_later(campaigns, job.campaign.id, id)
+  }
 }
 
 fn judge(campaigns: Catalog, build: Build, completed: [Code]) -> Verdict {
@@ -68,6 +75,26 @@ fn judge(campaigns: Catalog, build: Build, completed: [Code]) -> Verdict {
     result is :owed(_)
   } else {
     result is :clear
+  }
+
+  // A covered car is owed a campaign if none of its repairs is that one, an earlier or a later one.
+  claim every id, recall in campaigns.recalls {
+    if recall.campaign.covers(build) and every repair in completed {
+      not is_same_or_later(campaigns, repair, id)
+        and every link in recall.lineage { link.campaign != repair }
+    } {
+      is_owed(result, campaigns, id)
+    }
+  }
+
+  // If the campaign says to redo a repair, only its own fix or a later one lets the car off.
+  claim every id, recall in campaigns.recalls {
+    if recall.campaign.covers(build)
+        and recall.campaign.replaces is some(link)
+        and link.redo
+        and every repair in completed { not is_same_or_later(campaigns, repair, id) } {
+      is_owed(result, campaigns, id)
+    }
   }
 
   schedule = plan.schedule_for(campaigns, build, completed)
