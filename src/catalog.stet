@@ -67,7 +67,10 @@ pub fn Catalog.new(campaigns: [Campaign]) -> Catalog {
     recalls[id] = trace_back(campaign, listed)
   }
 
-  prove every id: Code { recalls.get(id)?.campaign.replaces == listed.get(id)?.replaces }
+  prove every id: Code {
+    recalls.get(id)?.campaign.replaces == listed.get(id)?.replaces
+  }
+
   Catalog { recalls }
 }
 

@@ -96,6 +96,8 @@ pub fn owed_recalls(campaigns: Catalog, build: Build, completed: [Code]) -> List
       and is_due(campaigns, recall, build, completed)
   }
 
+  claim result.all_distinct(recall => recall.campaign.id)
+
   // The car doesn't get both a fix and its replacement.
   claim every earlier in result {
     every later in result { not later.replaces(earlier.campaign.id) }
@@ -120,6 +122,10 @@ fn latest_of(campaigns: Catalog, open: [Recall]) -> List<Recall> {
 
   claim every recall in result {
     open.has(recall) and every later in open { not later.replaces(recall.campaign.id) }
+  }
+
+  claim if open.all_distinct(recall => recall.campaign.id) {
+    result.all_distinct(recall => recall.campaign.id)
   }
 
   claim every recall in open {

@@ -3,7 +3,7 @@ import ./campaign { Build }
 import ./catalog { Catalog, Recall }
 import ./code { Code }
 import ./order { Job, Schedule }
-import ./owed { is_due, stands_for }
+import ./owed { is_due, is_same_or_later, stands_for }
 
 pub fn schedule_for(campaigns: Catalog, build: Build, completed: [Code]) -> Schedule {
   // Every open recall is on the schedule or on hold, itself or by its replacement.
@@ -23,6 +23,15 @@ pub fn schedule_for(campaigns: Catalog, build: Build, completed: [Code]) -> Sche
     campaigns.recalls.get(job.campaign.id) is some(recall)
       and recall.campaign == job.campaign
       and is_due(campaigns, recall, build, completed)
+  }
+
+  // No work is planned twice: neither the same campaign, nor a fix and its replacement.
+  claim (result.ordered + result.held).all_distinct(job => job.campaign.id)
+  claim every job in result.ordered + result.held {
+    every other in result.ordered + result.held {
+      other.campaign.id == job.campaign.id
+        or not is_same_or_later(campaigns, other.campaign.id, job.campaign.id)
+    }
   }
 
   // No job starts while a fix that it requires is still open.

@@ -6,21 +6,21 @@ import ./order { Job, Schedule }
 pub data PartTotal { name: Text, quantity: Int }
 
 // The totals leave out the jobs that are on hold.
-pub data Sheet {
-  schedule: Schedule,
-  dismantling: Map<Code, Step>,
-  parts: Map<Code, PartTotal>,
-  labor_minutes: Int,
+pub type Sheet {
+  pub readonly schedule: Schedule,
+  pub readonly dismantling: Map<Code, Step>,
+  pub readonly parts: Map<Code, PartTotal>,
+  pub readonly labor_minutes: Int,
 }
+  // The labor is each repair's time, and each step's once, however many jobs need it.
+  claim @labor_minutes
+    == @schedule.ordered.sum(job => job.campaign.repair_minutes)
+      + @dismantling.values().sum(step => step.minutes)
+  claim is_dismantling_for(@dismantling, @schedule.ordered)
+  claim is_total_of(@parts, @schedule.ordered.flat_map(job => job.campaign.parts))
 
 pub fn Sheet.new(take schedule: Schedule) -> Sheet {
   claim result.schedule == old schedule
-
-  // The labor is each repair's time, and each step's once, however many jobs need it.
-  claim result.labor_minutes
-    == result.schedule.ordered.sum(job => job.campaign.repair_minutes)
-      + result.dismantling.values().sum(step => step.minutes)
-  claim is_dismantling_for(result.dismantling, result.schedule.ordered)
 
   dismantling = dismantling_for(schedule.ordered)
   parts = parts_for(schedule.ordered.flat_map(job => job.campaign.parts))
@@ -70,10 +70,22 @@ fn add_steps(edit steps: Map<Code, Step>, needed: [Step]) {
   }
 }
 
+// Every part that's needed is there, with all of its quantities added up, and there's no other.
+spec fn is_total_of(totals: Map<Code, PartTotal>, needed: [Part]) -> Bool {
+  (every part in needed { totals.has(part.number) }) and every number, total in totals {
+    total.quantity == needed.sum(part => if part.number == number { part.quantity } else { 0 })
+      and any part in needed { part.number == number and part.name == total.name }
+  }
+}
+
 // Parts are used up, so unlike steps they're never shared.
 fn parts_for(needed: [Part]) -> Map<Code, PartTotal> {
+  claim is_total_of(result, needed)
+
   var totals = Map<Code, PartTotal>()
-  for part in needed {
+  for at, part in needed {
+    invariant is_total_of(totals, needed[..at])
+
     edit total = totals.get_or_insert(part.number, PartTotal { name: part.name, quantity: 0 })
     total.quantity += part.quantity
   }
