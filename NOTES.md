@@ -24,7 +24,8 @@
 - A repair that was done under a replacement closes the campaigns that it replaces.
 - A replacement has its own `requires`, and doesn't inherit those of the fix that it replaces.
 - A job whose required fix has been replaced waits for the replacement, if the car is owed that.
-- A campaign that requires the fix that it replaces is on hold, unless that repair has been done.
+- A campaign that requires the fix that it replaces is on hold, unless a finished repair has
+  closed that fix: its own, a replacement's, or an earlier one that still stands.
 - If campaigns allow different times for the same dismantling step, the longest counts.
 - Parts are never shared: two fixes that each need a clip get two.
 - Cars are listed by their first booking's time. A car that's booked twice in a day gets one sheet.

@@ -27,6 +27,14 @@ pub spec fn is_due(campaigns: Catalog, recall: Recall, build: Build, completed: 
   }
 }
 
+// Whether a finished repair has closed the campaign `id`, which the manufacturer may not list.
+pub spec fn has_had(campaigns: Catalog, id: Code, completed: [Code]) -> Bool {
+  any repair in completed {
+    is_same_or_later(campaigns, repair, id)
+      or (campaigns.recalls.get(id) is some(recall) and still_stands(repair, recall))
+  }
+}
+
 // ## Working it out
 
 // Whether the fix of campaign `fix` is that of `wanted`, or a later one that replaces it.
@@ -70,6 +78,18 @@ fn is_open(campaigns: Catalog, recall: Recall, build: Build, completed: [Code]) 
   }
 
   recall.campaign.covers(build) and not completed.any(repair => closes(campaigns, repair, recall))
+}
+
+pub fn is_closed(campaigns: Catalog, id: Code, completed: [Code]) -> Bool {
+  claim result == has_had(campaigns, id, completed)
+
+  match campaigns.recalls.get(id) {
+    some(recall) => {
+      proof none_is_earlier_and_later(campaigns, recall)
+      completed.any(repair => closes(campaigns, repair, recall))
+    }
+    none => completed.any(repair => stands_for(campaigns, repair, id))
+  }
 }
 
 proof fn none_is_earlier_and_later(campaigns: Catalog, recall: Recall) {

@@ -3,7 +3,7 @@ import ./campaign { Build }
 import ./catalog { Catalog, Recall }
 import ./code { Code }
 import ./order { Job, Schedule }
-import ./owed { is_due, is_same_or_later, stands_for }
+import ./owed { has_had, is_due, is_same_or_later, stands_for }
 
 pub fn schedule_for(campaigns: Catalog, build: Build, completed: [Code]) -> Schedule {
   // Every open recall is on the schedule or on hold, itself or by its replacement.
@@ -47,7 +47,8 @@ pub fn schedule_for(campaigns: Catalog, build: Build, completed: [Code]) -> Sche
   owed_ids = recalls.map(recall => recall.campaign.id)
   prove every id, recall in campaigns.recalls {
     if is_due(campaigns, recall, build, completed) {
-      not completed.has(id) and any fix in owed_ids { stands_for(campaigns, fix, id) }
+      not has_had(campaigns, id, completed)
+        and any fix in owed_ids { stands_for(campaigns, fix, id) }
     }
   }
 
@@ -76,7 +77,7 @@ fn job_for(campaigns: Catalog, recall: Recall, owed_ids: [Code], completed: [Cod
   claim result.campaign == recall.campaign
   claim every required in recall.campaign.requires {
     every id in owed_ids {
-      if stands_for(campaigns, id, required) and not completed.has(required) {
+      if stands_for(campaigns, id, required) and not has_had(campaigns, required, completed) {
         result.after.has(id)
       }
     }
@@ -90,8 +91,8 @@ fn job_for(campaigns: Catalog, recall: Recall, owed_ids: [Code], completed: [Cod
   for required in recall.campaign.requires {
     match need_for(campaigns, recall.campaign.id, required, owed_ids, completed) {
       :met => {}
-      :after(ids) => job.after.extend(ids)
-      :not_owed => job.waived.push(required)
+      :after(ids) => for id in ids { job.after.push_unique(id) }
+      :not_owed => job.waived.push_unique(required)
     }
   }
 
@@ -110,12 +111,13 @@ fn need_for(
 ) -> Need {
   // A redo may require the very repair that it replaces. If that's done, it doesn't wait for
   // itself.
+  is_done = owed.is_closed(campaigns, required, completed)
   pending = owed_ids.filter(id => {
-    stands_for(campaigns, id, required) and not (id == job_id and completed.has(required))
+    stands_for(campaigns, id, required) and not (id == job_id and is_done)
   })
 
   if not pending.is_empty() { return :after(pending) }
-  if completed.any(repair => stands_for(campaigns, repair, required)) { return :met }
+  if is_done { return :met }
 
   // Nobody can tell whether an unlisted campaign covers the car. It's never scheduled, so waiting
   // for it puts the job on hold.

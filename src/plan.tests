@@ -49,6 +49,25 @@ test "a redo can require the repair that it replaces" {
   expect planned(campaigns) == ("", "B")
 }
 
+test "a redo can require a fix that an earlier or a later repair has closed" {
+  line = [fix("A"), replacing("B", "A", false)]
+  requiring_first = Campaign { ..replacing("C", "B", true), requires: codes("A") }
+  requiring_second = Campaign { ..requiring_first, requires: codes("B") }
+  expect planned(line + [requiring_first], "B") == ("C", "")
+  expect planned(line + [requiring_second], "A") == ("C", "")
+  expect planned([fix("A"), replacing("B", "A", true), requiring_second], "A") == ("", "C")
+}
+
+test "a required fix that an earlier repair has closed is met, and not waived" {
+  expect schedule([replacing("B", "A", false), requiring("C", "B")], "A").ordered[0].waived == []
+}
+
+test "a job names each fix that it follows once" {
+  campaigns = [requiring("C", "A B X X"), replacing("B", "A", true), for_other_cars(fix("X"))]
+  job = schedule(campaigns).ordered[1]
+  expect job.after == codes("B") and job.waived == codes("X")
+}
+
 test "a job names the finished repairs that it redoes" {
   campaigns = [fix("A"), replacing("B", "A", true), replacing("C", "B", false)]
   expect schedule(campaigns, "A").ordered[0].redoes == codes("A")
