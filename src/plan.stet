@@ -5,6 +5,8 @@ import ./code { Code }
 import ./order { Job, Schedule }
 import ./owed { has_had, is_due, is_same_or_later, stands_for }
 
+part proofs/plan
+
 pub fn schedule_for(campaigns: Catalog, build: Build, completed: [Code]) -> Schedule {
   // Every open recall is on the schedule or on hold, itself or by its replacement.
   claim every id, recall in campaigns.recalls {
@@ -43,60 +45,113 @@ pub fn schedule_for(campaigns: Catalog, build: Build, completed: [Code]) -> Sche
     }
   }
 
+  // A job is held exactly when an unlisted requirement or a circle stands in its way.
+  claim every job in result.held { is_blocked(campaigns, job, result, completed) }
+  claim every at in 0..result.ordered.size { is_ready(campaigns, at, result, completed) }
+
   recalls = owed.owed_recalls(campaigns, build, completed)
   owed_ids = recalls.map(recall => recall.campaign.id)
+  jobs = recalls.map(recall => job_for(campaigns, recall, owed_ids, completed))
+  spec given = jobs
+  schedule = order.arrange(jobs)
+
+  spec all = schedule.ordered + schedule.held
+  prove every job in given { knows_what_it_awaits(job, campaigns, owed_ids, completed) }
+  prove every job in all { given.has(job) }
+  prove every job in given { all.has(job) }
+  prove given.all_distinct(job => job.campaign.id)
+  prove all.all_distinct(job => job.campaign.id)
+  prove every job in all { knows_what_it_awaits(job, campaigns, owed_ids, completed) }
+  prove every job in all {
+    owed_ids.has(job.campaign.id) and campaigns.recalls.has(job.campaign.id)
+  }
+
+  prove every id in owed_ids {
+    any job in given { job.campaign.id == id }
+  }
+
+  prove every id in owed_ids {
+    any job in all { job.campaign.id == id }
+  }
+
+  proof held_jobs_are_blocked(campaigns, schedule, owed_ids, completed)
+  proof scheduled_jobs_are_ready(campaigns, schedule, owed_ids, completed)
   prove every id, recall in campaigns.recalls {
     if is_due(campaigns, recall, build, completed) {
       not has_had(campaigns, id, completed)
-        and any fix in owed_ids { stands_for(campaigns, fix, id) }
+        and any job in all { is_same_or_later(campaigns, job.campaign.id, id) }
     }
   }
 
-  jobs = recalls.map(recall => job_for(campaigns, recall, owed_ids, completed))
-  prove every job in jobs { waits_for_open_fixes(job, campaigns, build, completed) }
-
-  schedule = order.arrange(jobs)
-  prove every job in schedule.ordered { waits_for_open_fixes(job, campaigns, build, completed) }
   schedule
 }
 
-spec fn waits_for_open_fixes(
-  job: Job,
+// The job requires an unlisted campaign, or waits for a job that's held. Following such waits has
+// to end at an unlisted campaign, or go round a circle.
+spec fn is_blocked(campaigns: Catalog, job: Job, schedule: Schedule, completed: [Code]) -> Bool {
+  any required in job.campaign.requires {
+    is_unlisted(campaigns, required, schedule.ordered + schedule.held, completed)
+      or any other in schedule.held {
+        waits_for(campaigns, job.campaign.id, required, other.campaign.id, completed)
+      }
+  }
+}
+
+// The job at `at` requires no unlisted campaign, and all that it waits for is scheduled before it.
+spec fn is_ready(campaigns: Catalog, at: Int, schedule: Schedule, completed: [Code]) -> Bool {
+  job = schedule.ordered.get(at) else return false
+  every required in job.campaign.requires {
+    not is_unlisted(campaigns, required, schedule.ordered + schedule.held, completed)
+      and every i, other in schedule.ordered + schedule.held {
+        i < at or not waits_for(campaigns, job.campaign.id, required, other.campaign.id, completed)
+      }
+  }
+}
+
+// The manufacturer doesn't list `required`, and no repair or job takes its place.
+spec fn is_unlisted(campaigns: Catalog, required: Code, jobs: [Job], completed: [Code]) -> Bool {
+  not campaigns.recalls.has(required)
+    and not has_had(campaigns, required, completed)
+    and every job in jobs { not is_same_or_later(campaigns, job.campaign.id, required) }
+}
+
+// Whether requiring `required` makes the job `id` wait for the job `other`. A job that replaces the
+// fix that it requires waits for itself, unless the car has had that fix.
+spec fn waits_for(
   campaigns: Catalog,
-  build: Build,
+  id: Code,
+  required: Code,
+  other: Code,
   completed: [Code],
 ) -> Bool {
-  every id in job.campaign.requires {
-    if campaigns.recalls.get(id) is some(recall) and is_due(campaigns, recall, build, completed) {
-      any fix in job.after { stands_for(campaigns, fix, id) }
-    }
-  }
+  is_same_or_later(campaigns, other, required)
+    and not (other == id and has_had(campaigns, required, completed))
 }
 
 fn job_for(campaigns: Catalog, recall: Recall, owed_ids: [Code], completed: [Code]) -> Job {
   claim result.campaign == recall.campaign
-  claim every required in recall.campaign.requires {
-    every id in owed_ids {
-      if stands_for(campaigns, id, required) and not has_had(campaigns, required, completed) {
-        result.after.has(id)
-      }
-    }
-  }
+  claim knows_what_it_awaits(result, campaigns, owed_ids, completed)
 
-  var job = Job {
-    campaign: recall.campaign,
-    redoes: recall.lineage.map(link => link.campaign).filter(id => completed.has(id)),
-  }
+  var after = List<Code>(), waived = List<Code>()
+  for at, required in recall.campaign.requires {
+    invariant awaits_exactly(
+      after,
+      campaigns,
+      recall.campaign.id,
+      recall.campaign.requires[..at],
+      owed_ids,
+      completed,
+    )
 
-  for required in recall.campaign.requires {
     match need_for(campaigns, recall.campaign.id, required, owed_ids, completed) {
       :met => {}
-      :after(ids) => for id in ids { job.after.push_unique(id) }
-      :not_owed => job.waived.push_unique(required)
+      :after(ids) => after += ids.filter(id => not after.has(id))
+      :not_owed => waived.push_unique(required)
     }
   }
 
-  job
+  redoes = recall.lineage.map(link => link.campaign).filter(id => completed.has(id))
+  Job { campaign: recall.campaign, after, waived, redoes }
 }
 
 type Need = met | after(List<Code>) | not_owed
@@ -109,6 +164,11 @@ fn need_for(
   owed_ids: [Code],
   completed: [Code],
 ) -> Need {
+  claim every other: Code {
+    (result is :after(ids) and ids.has(other))
+      == is_awaited(campaigns, job_id, required, other, owed_ids, completed)
+  }
+
   // A redo may require the very repair that it replaces. If that's done, it doesn't wait for
   // itself.
   is_done = owed.is_closed(campaigns, required, completed)
