@@ -18,15 +18,67 @@ pub data CheckedVisit { visit: Visit, verdict: Verdict }
 
 // Fails only if the bookings can't be read. After that, any trouble leaves cars unchecked.
 pub fn check_day(dealership: Dealer, manufacturer: Maker, date: time.Date) -> List<CheckedVisit> {
+  claim succeeds == (Dealer.bookings returned _)
+
+  // Each booking that the dealer sent for this day has a verdict, once.
+  claim if succeeds {
+    any Dealer.bookings(_, asked) returned bookings {
+      asked == date and is_grouping(result.map(car => car.visit), bookings)
+    }
+  }
+
+  claim if succeeds {
+    every car in result { has_true_verdict(car) }
+  }
+
+  // No car is shown as clear, or given a work sheet, unless the campaigns were read.
+  claim if succeeds and (Maker.campaigns failed _ or Catalog.new failed _) {
+    every car in result { car.verdict is :unchecked(:no_campaigns(_)) }
+  }
+
   visits = visits_of(dealership.bookings(date))
   if visits.is_empty() { return [] }
 
   listed = manufacturer.campaigns() catch e { return all_unchecked(visits, e.operator_message()) }
   campaigns = Catalog(listed) catch e { return all_unchecked(visits, "{e}") }
-  tasks.map(visits, max_tasks: cars_at_once, visit => {
-    vin = visit.vin else return CheckedVisit { visit, verdict: :unchecked(:no_vin) }
-    CheckedVisit { visit, verdict: verdict.check_car(dealership, manufacturer, campaigns, vin) }
+  cars = tasks.map(visits, max_tasks: cars_at_once, visit => {
+    check_visit(dealership, manufacturer, campaigns, visit)
   })
+
+  prove every at, car in cars { car.visit == visits[at] }
+  prove cars.map(car => car.visit) == visits
+  prove every car in cars { is_checked_against(car, campaigns) }
+  cars
+}
+
+// Without a sound list of campaigns a car is unchecked. With one, it's checked against that list.
+spec fn has_true_verdict(car: CheckedVisit) -> Bool {
+  (car.verdict is :unchecked(_) and (Maker.campaigns failed _ or Catalog.new failed _))
+    or any Maker.campaigns returned listed {
+      any Catalog.new(given) returned campaigns {
+        given == listed and is_checked_against(car, campaigns)
+      }
+    }
+}
+
+spec fn is_checked_against(car: CheckedVisit, campaigns: Catalog) -> Bool {
+  match car.visit.vin {
+    some(vin) => verdict.is_verdict_for(car.verdict, campaigns, vin)
+    none => car.verdict is :unchecked(:no_vin)
+  }
+}
+
+fn check_visit(
+  dealership: Dealer,
+  manufacturer: Maker,
+  campaigns: Catalog,
+  visit: Visit,
+) -> CheckedVisit {
+  claim result.visit == visit
+  claim is_checked_against(result, campaigns)
+
+  vin = visit.vin else return CheckedVisit { visit, verdict: :unchecked(:no_vin) }
+  CheckedVisit { visit, verdict: verdict.check_car(dealership, manufacturer, campaigns, vin) }
 }
 
 fn all_unchecked(visits: [Visit], reason: Str) -> List<CheckedVisit> {

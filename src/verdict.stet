@@ -47,6 +47,8 @@ pub fn check_car(
     }
   }
 
+  claim is_verdict_for(result, campaigns, vin)
+
   build = manufacturer.build(vin) catch e { return :unchecked(:no_build(e.operator_message())) }
   completed = dealership.completed_campaigns(vin) catch e {
     covering = campaigns.recalls.filter_map((_, recall) => {
@@ -57,6 +59,21 @@ pub fn check_car(
   }
 
   judge(campaigns, build, completed)
+}
+
+// A car is only unchecked if a fetch for it failed. Any other verdict is the one for the build
+// details and the history that were fetched for this very car.
+pub spec fn is_verdict_for(verdict: Verdict, campaigns: Catalog, vin: Code) -> Bool {
+  if verdict is :unchecked(_) {
+    Maker.build(_, vin) failed _ or Dealer.completed_campaigns(_, vin) failed _
+  } else {
+    any Maker.build(_, built) returned build {
+      built == vin
+        and any Dealer.completed_campaigns(_, repaired) returned completed {
+          repaired == vin and identical(verdict, judge(campaigns, build, completed))
+        }
+    }
+  }
 }
 
 spec fn has_open_recall(campaigns: Catalog, build: Build, completed: [Code]) -> Bool {
@@ -75,6 +92,11 @@ fn judge(campaigns: Catalog, build: Build, completed: [Code]) -> Verdict {
     result is :owed(_)
   } else {
     result is :clear
+  }
+
+  // So all that's proved of a schedule is true of the car's sheet.
+  claim if result is :owed(work) {
+    work.schedule == plan.schedule_for(campaigns, build, completed)
   }
 
   // A covered car is owed a campaign if none of its repairs is that one, an earlier or a later one.
