@@ -28,7 +28,24 @@ fn tomorrow() -> time.Date {
   today.plus_days(1) else panic("today isn't the calendar's last day")
 }
 
+spec fn is_all_planned(cars: [day.CheckedVisit]) -> Bool {
+  every car in cars {
+    car.verdict is :clear or (car.verdict is :owed(work) and work.schedule.held.is_empty())
+  }
+}
+
 fn main() -> u8 {
+  // What's printed is the report on all of the cars that were checked, under that day's date.
+  claim before io.write_stdout(text) {
+    any day.check_day(_, _, date) returned cars { text == report.render(date, cars).bytes }
+  }
+
+  // The exit code is 0 or 1 exactly if the report was printed, and 1 if there's more to find out.
+  claim (result is 0 | 1) == (io.write_stdout returned _)
+  claim every day.check_day(_, _, _) returned cars {
+    result == 3 or result == if is_all_planned(cars) { 0 } else { 1 }
+  }
+
   options = cli.read<Options>("recalls") catch e { return cli.report(e) }
   (dealership, manufacturer, date) = (
     dealer.from_env(),

@@ -28,6 +28,15 @@ fn summary(verdicts: [Verdict]) -> Text {
 }
 
 fn car_lines(car: CheckedVisit) -> List<Text> {
+  // A car's entry is never left out, and opens with its own verdict.
+  claim if not car.visit.bookings.is_empty() {
+    result.size > car.visit.bookings.size and match car.verdict {
+      :clear => result[0].starts_with("CLEAR ")
+      :owed(_) => result[0].starts_with("OWED ")
+      :unchecked(_) => result[0].starts_with("UNCHECKED ")
+    }
+  }
+
   (status, details): (Text, List<Text>) = match car.verdict {
     :clear => ("CLEAR", [])
     :owed(work) => ("OWED", sheet_lines(work))

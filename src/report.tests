@@ -90,3 +90,41 @@ test "a server's text can't forge a line or reach the terminal" {
   )
   expect not text.contains("\nCLEAR") and not text.contains("\u{1b}")
 }
+
+type Outcome = clear | owed | held | unchecked
+
+test "each car is printed with its own verdict and bookings, and counted" (
+  cars: List<(Outcome, Bool)>,
+) {
+  var checked = List<CheckedVisit>(), expected = List<Text>()
+  for at, (outcome, is_booked_twice) in cars {
+    (found, status): (Verdict, Text) = match outcome {
+      :clear => (:clear, "CLEAR")
+      :owed => (owing([fix("A")]), "OWED")
+      :held => (owing([requiring("A", "GONE")]), "OWED")
+      :unchecked => (:unchecked(:no_build("x")), "UNCHECKED")
+    }
+
+    var visit = Visit { vin: code_of("V{at}"), bookings: [booking("{at}", "08:00", "V{at}")] }
+    expected += ["{status} V{at}", "  08:00 Ann Lee (booking {at})"]
+    if is_booked_twice {
+      visit.bookings.push(booking("{at}b", "15:30", "V{at}", "Bo"))
+      expected.push("  15:30 Bo (booking {at}b)")
+    }
+
+    checked.push(CheckedVisit { visit, verdict: found })
+  }
+
+  if cars.is_empty() { return }
+
+  date = time.Date.read("2027-03-02") else panic("that's a date")
+  text = render(date, checked)
+  expect text.lines().filter(line => line.contains(" V") or line.contains("(booking")).join("\n")
+    == expected.join("\n")
+
+  owed = cars.count(((outcome, _)) => outcome is :owed | :held)
+  clear = cars.count(((outcome, _)) => outcome is :clear)
+  noun = if cars.size == 1 { "car" } else { "cars" }
+  unchecked = cars.size - owed - clear
+  expect text.ends_with("\n{cars.size} {noun}: {owed} owed, {clear} clear, {unchecked} unchecked\n")
+}
