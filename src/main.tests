@@ -2,7 +2,7 @@
 // 09:00 UTC.
 import server/scenarios {
   Behavior, CommandResult, FakeResponse, PeerRequest, Peers, peer_address, run_command, set_peer,
-  set_peer_behavior,
+  set_peer_behavior, start_command,
 }
 
 with scenarios
@@ -168,6 +168,23 @@ test "without a sound list of campaigns, every car is unchecked" {
   })
 }
 
+test "a campaign that's listed twice counts once, unless the two differ" {
+  with_servers(() => {
+    same = "\{\"items\":[{campaigns[1]},{campaigns[1]}],\"next\":null}"
+    set_peer_behavior("maker", Behavior { path: "/campaigns", body: same })
+    run = run_command("")
+    expect run.exit_code == 0 and run.stdout.count("NEW Replace") == 1
+    expect run.stdout.contains("Labor: 40 min\n")
+
+    longer = campaigns[1].replace(":40,", ":41,")
+    different = "\{\"items\":[{campaigns[1]},{longer}],\"next\":null}"
+    set_peer_behavior("maker", Behavior { path: "/campaigns", body: different })
+    refused = run_command("")
+    expect refused.exit_code == 1
+    expect refused.stdout.count("campaign NEW is listed twice, with different details") == 3
+  })
+}
+
 test "a job on hold needs attention" {
   with_servers(() => {
     held = campaigns[1].replace(`"title"`, `"requires":["GONE"],"title"`)
@@ -204,6 +221,31 @@ test "without the bookings there's no report" {
     run = run_command("")
     expect run.exit_code == 3 and run.stdout == ""
     expect run.stderr.contains("can't read the bookings for 2027-03-02")
+  })
+}
+
+test "a malformed booking stops the report, and isn't skipped" {
+  with_servers(() => {
+    broken = each(
+      bookings[1].replace("08:00", "8 am"),
+      bookings[1].replace(`"id":"2",`, ""),
+      bookings[1].replace(`"Bo"`, "null"),
+      bookings[1].replace(`"v200"`, "200"),
+    )
+    body = "\{\"items\":[{bookings[0]},{broken}],\"next\":null}"
+    set_peer_behavior("dealer", Behavior { path: "/bookings", body })
+    run = run_command("")
+    expect run.exit_code == 3 and run.stdout == ""
+  })
+}
+
+test "a report that can't be written isn't a success" {
+  with_servers(() => {
+    set_peer_behavior("dealer", Behavior { delay: 1s })
+    process = start_command("")
+    process.close_output()
+    expect process.wait_for_exit(60s) == 3
+    expect process.stderr().contains("can't write the report")
   })
 }
 

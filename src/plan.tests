@@ -21,6 +21,10 @@ test "a required fix's replacement comes first in its place" {
   expect planned(campaigns, "A2") == ("B", "")
 }
 
+test "a replacement doesn't inherit what the earlier fix required" {
+  expect planned([requiring("A", "GONE"), replacing("B", "A", true)]) == ("B", "")
+}
+
 test "a required fix that doesn't cover the car is waived" {
   campaigns = [requiring("B", "A"), for_other_cars(fix("A"))]
   expect planned(campaigns) == ("B", "")

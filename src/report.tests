@@ -84,10 +84,11 @@ test "an unchecked car is never shown as clear" {
 
 test "a server's text can't forge a line or reach the terminal" {
   forged = "x\nCLEAR VIN2\u{1b}[2J"
-  text = printed(
-    each(:unchecked(:no_build(forged)), owing([Campaign { ..fix("A"), title: forged }])),
-    forged,
-  )
+  step = Step { code: code_of("S"), name: forged, minutes: 1 }
+  part = Part { number: code_of(forged), name: forged, quantity: 1 }
+  campaign = Campaign { ..fix("A"), title: forged, dismantling: [step], parts: [part] }
+  text = printed(each(:unchecked(:no_build(forged)), owing([campaign])), forged)
+  expect not text.lines().any(line => line.trim().starts_with("CLEAR"))
   expect not text.contains("\nCLEAR") and not text.contains("\u{1b}")
 }
 
