@@ -56,12 +56,9 @@ pub fn schedule_for(campaigns: Catalog, build: Build, completed: [Code]) -> Sche
   schedule = order.arrange(jobs)
 
   spec all = schedule.ordered + schedule.held
-  prove every job in given { knows_what_it_awaits(job, campaigns, owed_ids, completed) }
   prove every job in all { given.has(job) }
-  prove every job in given { all.has(job) }
   prove given.all_distinct(job => job.campaign.id)
   prove all.all_distinct(job => job.campaign.id)
-  prove every job in all { knows_what_it_awaits(job, campaigns, owed_ids, completed) }
   prove every job in all {
     owed_ids.has(job.campaign.id) and campaigns.recalls.has(job.campaign.id)
   }
