@@ -9,6 +9,8 @@
   that the car lacks. The fix that requires it goes ahead, and the sheet says so.
 - **What if the repair history can't be fetched?** The spec only speaks of build details. The car is
   unchecked here too, since assuming no repairs would have finished work done again.
+- **What if a fix requires the one that it replaces, and the car never had that?** It's on hold, even
+  if the earlier fix doesn't cover the car. Nothing says whether to do both or just the later one.
 
 ## Rules that must always hold
 1. A car is never shown as clear unless it was really checked. If its build details couldn't be
@@ -18,18 +20,23 @@
 4. No open recall goes missing: the sheet has its fix, or the fix that replaces it.
 5. A fix is never scheduled before one that it requires.
 6. A dismantling step that several fixes share is counted once.
-7. Every booking of the day appears in the report.
+7. Every booking of the day appears in the report, once.
+8. No campaign is on a car's sheet twice, and its parts are counted in full.
+9. A fix is on hold only for an unlisted requirement or a circle, its own or that of a fix that it
+   waits for.
 
 ## Other rules
 - A repair that was done under a replacement closes the campaigns that it replaces.
 - A replacement has its own `requires`, and doesn't inherit those of the fix that it replaces.
 - A job whose required fix has been replaced waits for the replacement, if the car is owed that.
-- A campaign that requires the fix that it replaces is on hold, unless a finished repair has
-  closed that fix: its own, a replacement's, or an earlier one that still stands.
+- A required fix counts as done if any finished repair closes it: its own, a replacement's, or an
+  earlier one that still stands.
 - If campaigns allow different times for the same dismantling step, the longest counts.
 - Parts are never shared: two fixes that each need a clip get two.
 - Cars are listed by their first booking's time. A car that's booked twice in a day gets one sheet.
-- A campaign or a booking that's repeated exactly, as when a list shifts between pages, counts once.
+- A campaign or a booking that's repeated exactly, as when a list shifts between pages, counts once,
+  with or without a VIN. Bookings that differ in any way are all shown, even if they share an id.
+- Each booking without a VIN counts as a car of its own.
 - Fixes keep the manufacturer's order, except where one has to wait for another.
 - One bad campaign leaves every car unchecked, since it might have covered any of them. That's one
   that's malformed, has no batch or a backward range, is listed twice with different details, or
