@@ -16,6 +16,12 @@ test "a range belongs to its own factory" {
   expect not campaign.covers(car(5, "GENK")) and not campaign.covers(car(25, "OHIO"))
 }
 
+test "a car isn't missed for how its factory's name was typed" {
+  campaign = Campaign { ..fix("A"), coverage: [batch(100, 200, "KÖLN NIEHL")] }
+  factory = each("Köln Niehl", "KO\u{308}LN NIEHL", "KÖLN\u{a0}NIEHL", "\u{feff}KÖLN NIEHL")
+  expect campaign.covers(car(150, factory))
+}
+
 test "a car needs all of a batch's options" {
   campaign = Campaign { ..fix("A"), coverage: [batch(100, 200, options: "TOW AWD")] }
   expect campaign.covers(car(options: "AWD ROOF TOW"))
