@@ -1,5 +1,5 @@
 import ./campaign { Campaign }
-import ./samples { car, codes, fix, for_other_cars, ids, replacing, requiring }
+import ./samples { car, code_of, codes, fix, for_other_cars, ids, replacing, requiring }
 
 fn schedule(campaigns: [Campaign], completed: Str = "") -> Schedule {
   schedule_for(Catalog(campaigns), car(), codes(completed))
@@ -60,6 +60,16 @@ test "a redo can require a fix that an earlier or a later repair has closed" {
   expect planned(line + [requiring_first], "B") == ("C", "")
   expect planned(line + [requiring_second], "A") == ("C", "")
   expect planned([fix("A"), replacing("B", "A", true), requiring_second], "A") == ("", "C")
+}
+
+test "two redos can both require the repair that they replace" {
+  redo = Campaign { ..replacing("B", "A", true), requires: codes("A") }
+  expect planned([fix("A"), redo, Campaign { ..redo, id: code_of("C") }], "A") == ("B C", "")
+}
+
+test "a fix goes ahead of a redo that requires it, if the car has had the first repair" {
+  redo = Campaign { ..replacing("A2", "A", true), requires: codes("B") }
+  expect planned([fix("A"), redo, requiring("B", "A")], "A") == ("B A2", "")
 }
 
 test "a required fix that an earlier repair has closed is met, and not waived" {
