@@ -28,7 +28,9 @@
 ## Other rules
 - A repair that was done under a replacement closes the campaigns that it replaces.
 - A replacement has its own `requires`, and doesn't inherit those of the fix that it replaces.
-- A job whose required fix has been replaced waits for the replacement, if the car is owed that.
+- A job whose required fix has been replaced waits for the replacement, if the car is owed that. But
+  if the car has had the required fix, the job doesn't wait for a replacement that depends on it,
+  directly or through other jobs, or that's the job itself.
 - A required fix counts as done if any finished repair closes it: its own, a replacement's, or an
   earlier one that still stands.
 - If campaigns allow different times for the same dismantling step, the longest counts.

@@ -2,6 +2,7 @@
 import ./campaign { Build }
 import ./catalog { Catalog, Recall }
 import ./code { Code }
+import ./depends { depends_on }
 import ./order { Job, Schedule }
 import ./owed { has_had, is_due, is_same_or_later, stands_for }
 
@@ -89,7 +90,14 @@ spec fn is_blocked(campaigns: Catalog, job: Job, schedule: Schedule, completed: 
   any required in job.campaign.requires {
     is_unlisted(campaigns, required, schedule.ordered + schedule.held, completed)
       or any other in schedule.held {
-        waits_for(campaigns, job.campaign.id, required, other.campaign.id, completed)
+        waits_for(
+          campaigns,
+          fixes_in(schedule),
+          job.campaign.id,
+          required,
+          other.campaign.id,
+          completed,
+        )
       }
   }
 }
@@ -100,7 +108,15 @@ spec fn is_ready(campaigns: Catalog, at: Int, schedule: Schedule, completed: [Co
   every required in job.campaign.requires {
     not is_unlisted(campaigns, required, schedule.ordered + schedule.held, completed)
       and every i, other in schedule.ordered + schedule.held {
-        i < at or not waits_for(campaigns, job.campaign.id, required, other.campaign.id, completed)
+        i < at
+          or not waits_for(
+            campaigns,
+            fixes_in(schedule),
+            job.campaign.id,
+            required,
+            other.campaign.id,
+            completed,
+          )
       }
   }
 }
@@ -112,17 +128,22 @@ spec fn is_unlisted(campaigns: Catalog, required: Code, jobs: [Job], completed: 
     and every job in jobs { not is_same_or_later(campaigns, job.campaign.id, required) }
 }
 
-// Whether requiring `required` makes the job `id` wait for the job `other`. A job that replaces the
-// fix that it requires waits for itself, unless the car has had that fix.
+// Whether requiring `required` makes the job `id` wait for the job `other`, when the car is owed
+// `fixes`. If the car has had the required fix, the job doesn't wait for one that depends on it.
 spec fn waits_for(
   campaigns: Catalog,
+  fixes: [Code],
   id: Code,
   required: Code,
   other: Code,
   completed: [Code],
 ) -> Bool {
   is_same_or_later(campaigns, other, required)
-    and not (other == id and has_had(campaigns, required, completed))
+    and not (has_had(campaigns, required, completed) and depends_on(campaigns, fixes, other, id))
+}
+
+spec fn fixes_in(schedule: Schedule) -> [Code] {
+  (schedule.ordered + schedule.held).map(job => job.campaign.id)
 }
 
 fn job_for(campaigns: Catalog, recall: Recall, owed_ids: [Code], completed: [Code]) -> Job {
@@ -166,12 +187,15 @@ fn need_for(
       == is_awaited(campaigns, job_id, required, other, owed_ids, completed)
   }
 
-  // A redo may require the very repair that it replaces. If that's done, it doesn't wait for
-  // itself.
   is_done = owed.is_closed(campaigns, required, completed)
-  pending = owed_ids.filter(id => {
-    stands_for(campaigns, id, required) and not (id == job_id and is_done)
-  })
+  var pending = owed_ids.filter(id => stands_for(campaigns, id, required))
+
+  // If the car has had the required fix, waiting for its redo mustn't make a circle. That redo may
+  // be this very job, or depend on it.
+  if is_done and not pending.is_empty() {
+    dependents = depends.dependents(campaigns, owed_ids, job_id)
+    pending.retain(id => not dependents.has(id))
+  }
 
   if not pending.is_empty() { return :after(pending) }
   if is_done { return :met }

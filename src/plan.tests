@@ -73,6 +73,13 @@ test "a fix goes ahead of a redo that requires it, if the car has had the first 
   expect planned([fix("A"), redo, requiring("B", "A")], "A") == ("B A2", "")
 }
 
+test "a fix still waits for a redo that doesn't depend on it, even one that's held" {
+  others = [requiring("D", "A"), requiring("C", "B"), requiring("B", "A"), fix("A")]
+  redo = Campaign { ..replacing("A2", "A", true), requires: codes("C") }
+  expect planned(others + [redo], "A") == ("B C A2 D", "")
+  expect planned(others + [Campaign { ..redo, requires: codes("C GONE") }], "A") == ("B C", "D A2")
+}
+
 test "a required fix that an earlier repair has closed is met, and not waived" {
   expect schedule([replacing("B", "A", false), requiring("C", "B")], "A").ordered[0].waived == []
 }

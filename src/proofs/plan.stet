@@ -10,7 +10,7 @@ spec fn is_awaited(
   owed_ids: [Code],
   completed: [Code],
 ) -> Bool {
-  (owed_ids.has(other) and waits_for(campaigns, id, required, other, completed))
+  (owed_ids.has(other) and waits_for(campaigns, owed_ids, id, required, other, completed))
     or (other == required
       and not campaigns.recalls.has(required)
       and not has_had(campaigns, required, completed)
@@ -75,6 +75,8 @@ proof fn held_jobs_are_blocked(
   require every job in schedule.held { not order.can_follow(job, schedule.ordered) }
 
   claim every job in schedule.held { is_blocked(campaigns, job, schedule, completed) }
+
+  depends.order_is_ignored(campaigns, fixes_in(schedule), owed_ids)
 }
 
 proof fn scheduled_jobs_are_ready(
@@ -87,4 +89,16 @@ proof fn scheduled_jobs_are_ready(
   require every at, job in schedule.ordered { order.can_follow(job, schedule.ordered[..at]) }
 
   claim every at in 0..schedule.ordered.size { is_ready(campaigns, at, schedule, completed) }
+
+  depends.order_is_ignored(campaigns, fixes_in(schedule), owed_ids)
+  prove every id: Code, required: Code, other: Code {
+    waits_for(campaigns, fixes_in(schedule), id, required, other, completed)
+      == waits_for(campaigns, owed_ids, id, required, other, completed)
+  }
+
+  prove every at, job in schedule.ordered {
+    every i, other in schedule.ordered + schedule.held {
+      i < at or not job.after.has(other.campaign.id)
+    }
+  }
 }
