@@ -75,6 +75,16 @@ test "a held job says what it waits for" {
     """
 }
 
+test "a job that's held for a replacement names the fix that it requires" {
+  own = Campaign { ..replacing("B", "A", true), requires: codes("A") }
+  expect printed(owing([fix("A"), own]))
+    .contains("B Fix B\n      Needs A first, but also replaces it, and the car never had it.\n\n")
+
+  later = Campaign { ..replacing("A2", "A", true), requires: codes("B") }
+  expect printed(owing([fix("A"), requiring("B", "A"), later]))
+    .contains("B Fix B\n      Needs A first, whose replacement A2 is on hold.\n    A2 Fix A2\n")
+}
+
 test "an unchecked car is never shown as clear" {
   gap: Gap = each(:no_vin, :no_campaigns("x"), :no_build("x"), :no_history("x", []))
   text = printed(:unchecked(gap))
