@@ -1,6 +1,8 @@
 import random
 import ./campaign { Campaign }
-import ./samples { car, code_of, codes, fix, for_other_cars, ids, replacing, requiring }
+import ./samples {
+  car, code_of, codes, fix, for_other_cars, ids, issued_in_turn, replacing, requiring,
+}
 
 fn schedule(campaigns: [Campaign], completed: Str = "") -> Schedule {
   schedule_for(Catalog(campaigns), car(), codes(completed))
@@ -96,27 +98,10 @@ test "a job names the finished repairs that it redoes" {
   expect schedule(campaigns).ordered[0].redoes.is_empty()
 }
 
-// ## Campaigns that were issued one by one, so that each can only name earlier ones
-
-fn issue(edit rng: random.Rng) -> List<Campaign> {
-  var campaigns: List<Campaign> = [fix("0")]
-  for at in 1..=1 + rng.below(6) {
-    var campaign = fix("{at}")
-    if rng.below(2) == 0 {
-      campaign = replacing("{at}", "{rng.below(at)}", rng.below(4) > 0)
-    }
-
-    for _ in 0..rng.below(3) { campaign.requires.push(code_of("{rng.below(at)}")) }
-    campaigns.push(if rng.below(6) == 0 { for_other_cars(campaign) } else { campaign })
-  }
-
-  campaigns
-}
-
 // A car that missed a required fix before it was replaced is an open question in NOTES.md.
 test "nothing is held if the car could follow the campaigns as they came" (seed: u64) {
   var rng = random.new(seed), completed = ""
-  campaigns = issue(edit rng)
+  campaigns = issued_in_turn(edit rng)
   for campaign in campaigns {
     is_required = campaigns.any(other => other.requires.has(campaign.id))
     is_replaced = campaigns.any(other => other.replaces?.campaign == campaign.id)

@@ -1,8 +1,11 @@
+import random
 import ./campaign { Part, Step }
 import ./catalog { Catalog }
 import ./day { Visit }
 import ./plan
-import ./samples { booking, car, code_of, codes, fix, for_other_cars, replacing, requiring }
+import ./samples {
+  booking, car, code_of, codes, fix, for_other_cars, issued_in_turn, replacing, requiring,
+}
 
 fn printed(found: Verdict, customer: Str = "Ann Lee") -> Text {
   visit = Visit { vin: code_of("VIN1"), bookings: [booking("7", "08:05", "VIN1", customer)] }
@@ -83,6 +86,26 @@ test "a job that's held for a replacement names the fix that it requires" {
   later = Campaign { ..replacing("A2", "A", true), requires: codes("B") }
   expect printed(owing([fix("A"), requiring("B", "A"), later]))
     .contains("B Fix B\n      Needs A first, whose replacement A2 is on hold.\n    A2 Fix A2\n")
+}
+
+test "each hold is explained by the campaign's own requirements" (seed: u64) {
+  var rng = random.new(seed), completed = ""
+  var campaigns = issued_in_turn(edit rng)
+  for edit campaign in campaigns {
+    if rng.below(6) == 0 { campaign.requires.push(code_of("GONE")) }
+    if rng.below(6) == 0 { completed.add("{campaign.id} ") }
+  }
+
+  :owed(work) = owing(campaigns, completed) else panic("it has a sheet")
+  entries = held_lines(work).join("\n").replace("\n  ", ";").lines().map(line => "{line}")
+  expect entries.size == work.schedule.held.size
+  for at, job in work.schedule.held {
+    lines = entries[at].split(';').list()
+    expect lines[0] == heading(job.campaign) and lines.size > 1
+    for reason in lines[1..] {
+      expect job.campaign.requires.any(id => reason.starts_with("Needs {id} first, "))
+    }
+  }
 }
 
 test "an unchecked car is never shown as clear" {

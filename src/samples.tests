@@ -1,4 +1,5 @@
 // Short ways to write test data.
+import random
 import time
 import ./campaign { Batch, Build, Campaign, Replacement }
 import ./code { Code }
@@ -39,6 +40,22 @@ pub fn requiring(id: Str, required: Str) -> Campaign {
 
 pub fn for_other_cars(campaign: Campaign) -> Campaign {
   Campaign { ..campaign, coverage: [batch(1, 2)] }
+}
+
+// Campaigns that were issued one by one, so that each can only name earlier ones.
+pub fn issued_in_turn(edit rng: random.Rng) -> List<Campaign> {
+  var campaigns: List<Campaign> = [fix("0")]
+  for at in 1..=1 + rng.below(6) {
+    var campaign = fix("{at}")
+    if rng.below(2) == 0 {
+      campaign = replacing("{at}", "{rng.below(at)}", rng.below(4) > 0)
+    }
+
+    for _ in 0..rng.below(3) { campaign.requires.push(code_of("{rng.below(at)}")) }
+    campaigns.push(if rng.below(6) == 0 { for_other_cars(campaign) } else { campaign })
+  }
+
+  campaigns
 }
 
 pub fn booking(id: Str, at: Str, vin: Text?, customer: Str = "Ann Lee") -> Booking {
