@@ -2,10 +2,14 @@
 import ./campaign { Campaign }
 import ./code { Code }
 
+// A job waits for `fix` because it requires `required`, which is that fix or one that it replaces.
+pub data Wait { required: Code, fix: Code }
+
 // One fix for one car.
 pub data Job {
   campaign: Campaign,
   after: List<Code> = [],   // the fixes that have to be done first
+  waits: List<Wait> = [],   // why each of those has to be
   waived: List<Code> = [],  // required fixes that this car isn't owed, and never had
   redoes: List<Code> = [],  // finished repairs that this has to redo
 }

@@ -3,7 +3,7 @@ import ./campaign { Build }
 import ./catalog { Catalog, Recall }
 import ./code { Code }
 import ./depends { depends_on }
-import ./order { Job, Schedule }
+import ./order { Job, Schedule, Wait }
 import ./owed { has_had, is_due, is_same_or_later, stands_for }
 
 part proofs/plan
@@ -150,7 +150,7 @@ fn job_for(campaigns: Catalog, recall: Recall, owed_ids: [Code], completed: [Cod
   claim result.campaign == recall.campaign
   claim knows_what_it_awaits(result, campaigns, owed_ids, completed)
 
-  var after = List<Code>(), waived = List<Code>()
+  var after = List<Code>(), waits = List<Wait>(), waived = List<Code>()
   for at, required in recall.campaign.requires {
     invariant awaits_exactly(
       after,
@@ -163,13 +163,16 @@ fn job_for(campaigns: Catalog, recall: Recall, owed_ids: [Code], completed: [Cod
 
     match need_for(campaigns, recall.campaign.id, required, owed_ids, completed) {
       :met => {}
-      :after(ids) => after += ids.filter(id => not after.has(id))
+      :after(ids) => {
+        after += ids.filter(id => not after.has(id))
+        for fix in ids { waits.push_unique(Wait { required, fix }) }
+      }
       :not_owed => waived.push_unique(required)
     }
   }
 
   redoes = recall.lineage.map(link => link.campaign).filter(id => completed.has(id))
-  Job { campaign: recall.campaign, after, waived, redoes }
+  Job { campaign: recall.campaign, after, waits, waived, redoes }
 }
 
 type Need = met | after(List<Code>) | not_owed

@@ -5,7 +5,7 @@ import unicode
 import ./campaign { Campaign }
 import ./code { Code }
 import ./day { CheckedVisit }
-import ./order { Job }
+import ./order { Job, Wait }
 import ./sheet { Sheet }
 import ./verdict { Gap, Verdict }
 
@@ -106,15 +106,20 @@ fn job_notes(job: Job) -> List<Text> {
 fn held_lines(work: Sheet) -> List<Text> {
   held = work.schedule.held
   held.flat_map(job => {
-    blockers = job.after.filter(id => not work.schedule.ordered.any(done => done.campaign.id == id))
-    reasons = blockers.map(id => {
-      is_held = held.any(other => other.campaign.id == id)
-      "Needs {id} first, which {if is_held { "is on hold" } else { "the manufacturer doesn't list" }}."
-    })
-
+    unmet = job.waits.filter(wait => not has_job(work.schedule.ordered, wait.fix))
+    reasons = unmet.map(wait => "Needs {wait.required} first, {obstacle(job, wait, held)}.")
     section(heading(job.campaign), reasons)
   })
 }
+
+fn obstacle(job: Job, wait: Wait, held: [Job]) -> Text {
+  if not has_job(held, wait.fix) { return "which the manufacturer doesn't list" }
+  if wait.fix == wait.required { return "which is on hold" }
+  if wait.fix == job.campaign.id { return "but also replaces it, and the car never had it" }
+  "whose replacement {wait.fix} is on hold"
+}
+
+fn has_job(jobs: [Job], id: Code) -> Bool { jobs.any(job => job.campaign.id == id) }
 
 fn heading(fix: Campaign) -> Text { "{fix.id} {fix.title}" }
 
