@@ -22,6 +22,8 @@ type Status = completed | open | canceled
 data Repair is Json { campaign: Text? = none, status: Status }
 
 pub fn Dealer.bookings(self, day: time.Date) -> List<Booking> {
+  claim web.Client.get_json.calls.size <= service.max_pages
+
   service.all_pages(cursor => match cursor {
     none => @api.get_json<Page<Booking>>("/bookings?date={day}")
     some(next) => @api.get_json<Page<Booking>>("/bookings?date={day}&cursor={next}")
@@ -30,6 +32,8 @@ pub fn Dealer.bookings(self, day: time.Date) -> List<Booking> {
 
 // Returns the campaigns whose repairs have been finished on this car.
 pub fn Dealer.completed_campaigns(self, vin: Code) -> List<Code> {
+  claim web.Client.get_json.calls.size <= service.max_pages
+
   repairs = service.all_pages(cursor => match cursor {
     none => @api.get_json<Page<Repair>>("/vehicles/{vin}/repairs")
     some(next) => @api.get_json<Page<Repair>>("/vehicles/{vin}/repairs?cursor={next}")

@@ -12,6 +12,8 @@ pub fn from_env() -> Maker {
 }
 
 pub fn Maker.campaigns(self) -> List<Campaign> {
+  claim web.Client.get_json.calls.size <= service.max_pages
+
   service.all_pages(cursor => match cursor {
     none => @api.get_json<Page<Campaign>>("/campaigns")
     some(next) => @api.get_json<Page<Campaign>>("/campaigns?cursor={next}")

@@ -13,6 +13,9 @@ pub fn with_retries(api: web.Client) -> web.Client {
 pub data Page<T> { items: List<T>, next: Text?? }
 pub Page<T: Json> is Json
 
+// Far more than any real list has. A server that never ends one mustn't hold up the whole report.
+pub const max_pages = 1000
+
 // Returns the whole list or fails, since part of a list could make a car look clear. `fetch` gets
 // each page's cursor, which is none for the first.
 pub fn all_pages<T: Owned>(fetch: fn(Str?) -> Page<T> fails error.Error) -> List<T> {
