@@ -41,6 +41,7 @@ Servers is Peers {
       ["bookings"] => page(request, [])
       ["vehicles", "V100", "repairs"] => page(request, [old_repair, new_repair])
       ["vehicles", "V200", "repairs"] => page(request, [old_repair])
+      ["vehicles", "V999", "repairs"] => endless_page(request)
       ["vehicles", _, "repairs"] => page(request, [])
       ["vehicles", vin] => FakeResponse {
         body: "\{\"vin\":\"{vin}\",\"factory\":\"Ohio\",\"serial\":{vin[1..]},\"options\":[]}",
@@ -57,6 +58,10 @@ fn page(request: PeerRequest, items: [Text]) -> FakeResponse {
   at = (request.query.get("cursor") else "0").to_int() else panic("the cursor is one that was sent")
   next: Text = if at + 1 < items.size { "\"{at + 1}\"" } else { "null" }
   FakeResponse { body: "\{\"items\":[{items.get(at) else ""}],\"next\":{next}}" }
+}
+
+fn endless_page(request: PeerRequest) -> FakeResponse {
+  FakeResponse { body: "\{\"items\":[],\"next\":\"{request.query.get("cursor") else ""}x\"}" }
 }
 
 fn with_servers(scene: fn()) {
@@ -148,6 +153,16 @@ test "a car without its history is unchecked, and lists the campaigns that cover
       == "OWED V200; UNCHECKED V100; CLEAR V201; 3 cars: 1 owed, 1 clear, 1 unchecked"
     expect run.exit_code == 1
     expect run.stdout.contains("open\n    OLD Tape the harness\n    NEW Replace the harness\n")
+  })
+}
+
+test "a car whose history never ends is unchecked, and the others go on" {
+  with_servers(() => {
+    body = "\{\"items\":[{bookings[0].replace("V100", "V999")},{bookings[1]}],\"next\":null}"
+    set_peer_behavior("dealer", Behavior { path: "/bookings", body })
+    run = run_command("")
+    expect verdicts(run) == "OWED V200; UNCHECKED V999; 2 cars: 1 owed, 0 clear, 1 unchecked"
+    expect run.exit_code == 1 and run.stdout.contains("the list hasn't ended after 1000 pages")
   })
 }
 

@@ -19,15 +19,17 @@ pub const max_pages = 1000
 // Returns the whole list or fails, since part of a list could make a car look clear. `fetch` gets
 // each page's cursor, which is none for the first.
 pub fn all_pages<T: Owned>(fetch: fn(Str?) -> Page<T> fails error.Error) -> List<T> {
-  var items = List<T>(), seen = Set<Text>(), page = fetch(none)
-  loop {
-    Page { items: more, next } = take page
+  var items = List<T>(), seen = Set<Text>(), cursor: Text? = none
+  for _ in 0..max_pages {
+    Page { items: more, next } = fetch(cursor)
     items.append(more)
     ending = next else fail error.other("a page doesn't say whether another follows it")
-    cursor = ending else return items
-    if seen.has(cursor) { fail error.other("the list's pages go round in a circle") }
+    following = ending else return items
+    if seen.has(following) { fail error.other("the list's pages go round in a circle") }
 
-    seen.add(cursor)
-    page = fetch(cursor)
+    seen.add(following)
+    cursor = following
   }
+
+  fail error.other("the list hasn't ended after {max_pages} pages")
 }
