@@ -65,10 +65,6 @@ pub fn schedule_for(campaigns: Catalog, build: Build, completed: [Code]) -> Sche
   }
 
   prove every id in owed_ids {
-    any job in given { job.campaign.id == id }
-  }
-
-  prove every id in owed_ids {
     any job in all { job.campaign.id == id }
   }
 

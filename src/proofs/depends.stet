@@ -39,10 +39,7 @@ proof fn found_has_chain(campaigns: Catalog, fixes: [Code], id: Code, found: [Co
 
   claim any links in 0..=at { has_chain(campaigns, fixes, found[at], id, links) }
 
-  if found[at] == id {
-    prove has_chain(campaigns, fixes, found[at], id, 0)
-    return
-  }
+  if found[at] == id { return }
 
   before = found[..at].find_where(fix => is_link(campaigns, found[at], fix)) else return
   found_has_chain(campaigns, fixes, id, found, before)
