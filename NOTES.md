@@ -7,10 +7,20 @@
   repair stands, and closes the replacement too.
 - **What if a required fix doesn't cover the car?** It isn't done, since it may be for equipment
   that the car lacks. The fix that requires it goes ahead, and the sheet says so.
+  It doesn't wait for what the skipped fix requires or replaces either, even if the car is owed that.
 - **What if the repair history can't be fetched?** The spec only speaks of build details. The car is
   unchecked here too, since assuming no repairs would have finished work done again.
 - **What if a fix requires the one that it replaces, and the car never had that?** It's on hold, even
   if the earlier fix doesn't cover the car. Nothing says whether to do both or just the later one.
+  The same goes if it requires that fix through others: B requires A, and A's replacement requires B.
+- **Should an empty list of campaigns be believed?** It is, so every car with build details and a
+  history is clear. If the manufacturer always has some, those cars could be unchecked instead.
+- **Is a factory or an option that no campaign names a mistake?** It's taken as it is, so a car from
+  `KOELN` is clear of a campaign for `KÖLN`. Catching that needs a list of the valid codes.
+- **What if a campaign has a completed repair and also an open or a canceled one?** It's closed. The
+  history has no dates, so a repair that was reopened can't be told from a stale work order.
+- **How long may a server take?** A list may have 1,000 pages, and each try 10 s. The run has no
+  deadline, so a server that stops answering costs 30 s for every 8 cars before the report comes.
 
 ## Rules that must always hold
 1. A car is never shown as clear unless it was really checked. If its build details couldn't be
